@@ -38,7 +38,7 @@ fn record_failure(edit drive: Drive, place: [Text], reason: system.FsError) {
   // folder, which may be listed but not searched.
   folder = place[..place.size - 1]
   drive.add(folder, place[place.size - 1], :other)
-  drive.mark_unread(if reason is :denied { folder } else { place }, "{reason}")
+  drive.mark_unread(if reason is :denied { copy folder } else { copy place }, "{reason}")
 }
 
 // Returns the entry and the device that it's on, or none if it has just been removed.

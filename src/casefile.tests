@@ -1,0 +1,43 @@
+import ./drive { Stamp }
+import ./evidence { Fingerprint, Kind }
+
+fn clue(source: Str, path: Str, contents: Str, kind: Kind = :link) -> Clue {
+  place = names.split(source)
+  trace = Trace { fingerprint: Fingerprint { kind, contents }, source, says: path }
+  Clue { trace, folder: copy place[..place.size - 1], path }
+}
+
+fn filed(clues: [Clue]) -> Casefile {
+  var drive = Drive.new("/mnt/desk", [])
+  for folder in ["maps", "Art", "art"] { drive.add([], folder, :folder) }
+  drive.add(["maps"], "key.png", :file(Stamp { size: 1, modified: 0 }))
+
+  var casefile = Casefile.new()
+  for each_clue in clues { casefile.add(drive, each_clue) }
+  casefile
+}
+
+// Returns each case's path, and how many traces count for it.
+fn tally(clues: [Clue]) -> List<Text> {
+  filed(clues).cases().map(case => "{names.path(case.place)} {case.evidence.count()}")
+}
+
+test "traces merge when they lead to the same place, however they spell it" {
+  expect tally([
+    clue("a", "maps/old/caf\u{e9}.png", "1"),
+    clue("maps/b", "Old/Cafe\u{301}.PNG", "2"),
+    clue("maps/c", "/mnt/desk/maps/../maps/old/caf\u{e9}.png", "3"),
+    clue("d", "caf\u{e9}.png", "4"),
+  ]) == ["caf\u{e9}.png 1", "maps/old/caf\u{e9}.png 3"]
+}
+
+test "surviving folders that differ only in case are kept apart" {
+  expect tally([clue("a", "Art/x.png", "1"), clue("b", "art/x.png", "2")])
+    == ["Art/x.png 1", "art/x.png 1"]
+}
+
+test "a trace of a surviving file, or of one off the drive, opens no case" {
+  casefile = filed([clue("a", "maps/key.png", "1"), clue("b", "/Volumes/Desk/maps/x.png", "2")])
+  expect casefile.cases().is_empty()
+  expect casefile.outside == Map.of_pairs([("/Volumes/Desk", 1)])
+}
