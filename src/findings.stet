@@ -3,10 +3,10 @@ import ./drive { Drive }
 import ./evidence { Evidence }
 import ./names { Place }
 
-pub table Verdict | label: Str {
-  lost            | "lost"
-  guess           | "guess"
-  unknown         | "unknown"
+pub table Verdict | label: Str | plural: Str {
+  lost            | "lost"     | "lost"
+  guess           | "guess"    | "guesses"
+  unknown         | "unknown"  | "unknown"
 }
 
 // Only `judge` makes one, so every name in a report has been through it.
