@@ -3,13 +3,31 @@ import ./drive { Drive }
 import ./evidence { Evidence, Trace }
 import ./names { Place }
 
-// A trace, and the path that it gives. A relative path starts at `folder`.
-pub data Clue { trace: Trace, folder: Place, path: Text }
+// The file that a trace points to. A relative path starts at `folder`. Where the trace doesn't give
+// the whole name, `stand_ins` has the other names that the file may have had.
+pub data Target {
+  folder: Place,
+  path: Text,
+  stand_ins: List<Text> = [],
+  ignores_case: Bool = false,
+}
+
+pub fn Target.survives(self, drive: Drive) -> Bool {
+  drive.resolve(@folder, @path) is :inside(place) and @survives_at(drive, place)
+}
+
+fn Target.survives_at(self, drive: Drive, place: [Text]) -> Bool {
+  if drive.standing(place) is :present { return true }
+
+  (folder, name) = (place[..place.size - 1], place[place.size - 1][..])
+  (@ignores_case and drive.spelling(folder, name) is not none)
+    or @stand_ins.any(other => drive.spelling(folder, other) is not none)
+}
 
 // All the evidence for one name that wasn't seen on the drive.
-pub data Case { place: Place, evidence: Evidence }
+pub data Case { place: Place, stand_ins: List<Text>, evidence: Evidence }
 
-data Pointer { trace: Trace, place: Place }
+data Pointer { trace: Trace, place: Place, stand_ins: List<Text> }
 
 pub type Casefile {
   pointers: List<Pointer> = [],
@@ -21,11 +39,11 @@ pub type Casefile {
 
 pub fn Casefile.new() -> Casefile { Casefile {} }
 
-pub fn Casefile.add(edit self, drive: Drive, clue: Clue) {
-  match drive.resolve(clue.folder, clue.path) {
-    :inside(place) => if drive.standing(place) is not :present {
+pub fn Casefile.add(edit self, drive: Drive, target: Target, trace: Trace) {
+  match drive.resolve(target.folder, target.path) {
+    :inside(place) => if not target.survives_at(drive, place) {
       spelled = @respell(drive, place)
-      @pointers.push(Pointer { trace: clue.trace, place: spelled })
+      @pointers.push(Pointer { trace, place: spelled, stand_ins: target.stand_ins })
     }
     :outside(absolute) => {
       folder = absolute[..max(absolute.size - 1, 0)]
@@ -50,15 +68,30 @@ fn Casefile.respell(edit self, drive: Drive, place: [Text]) -> Place {
   spelled
 }
 
+// Returns where the pointer's file was. If other traces give one of its stand-ins, it's that one.
+fn Casefile.place_of(self, pointer: Pointer) -> Place {
+  folder = pointer.place[..pointer.place.size - 1]
+  for other in pointer.stand_ins {
+    if @spellings.get(names.child(folder, names.key(other))) is some(name) {
+      return names.child(folder, name)
+    }
+  }
+
+  pointer.place
+}
+
 // Returns a case for each absent name, in the order of their places.
 pub fn Casefile.cases(self) -> List<Case> {
   var cases = Map<Place, Case>()
   for pointer in @pointers {
-    if edit cases.get(pointer.place) is some(case) {
-      case.evidence.add(pointer.trace)
-    } else {
-      cases[pointer.place] = Case { place: pointer.place, evidence: Evidence.new(pointer.trace) }
-    }
+    place = @place_of(pointer)
+    stand_ins = if place == pointer.place { pointer.stand_ins[..] } else { [] }
+    edit case = cases.get_or_insert_by(place, () => {
+      Case { place, stand_ins: copy stand_ins, evidence: Evidence.new(pointer.trace) }
+    })
+
+    case.evidence.add(pointer.trace)
+    if stand_ins.is_empty() { case.stand_ins.clear() }  // This trace knows the whole name.
   }
 
   cases.values().sorted_by(case => case.place[..])

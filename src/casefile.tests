@@ -1,10 +1,12 @@
 import ./drive { Stamp }
-import ./evidence { Fingerprint, Kind }
+import ./evidence { Fingerprint }
 
-fn clue(source: Str, path: Str, contents: Str, kind: Kind = :link) -> Clue {
+data Clue { target: Target, trace: Trace }
+
+fn clue(source: Str, path: Str, contents: Str, stand_ins: List<Text> = []) -> Clue {
   place = names.split(source)
-  trace = Trace { fingerprint: Fingerprint { kind, contents }, source, says: path }
-  Clue { trace, folder: copy place[..place.size - 1], path }
+  trace = Trace { fingerprint: Fingerprint { kind: :link, contents }, source, says: path }
+  Clue { trace, target: Target { folder: copy place[..place.size - 1], path, stand_ins } }
 }
 
 fn filed(clues: [Clue]) -> Casefile {
@@ -13,7 +15,7 @@ fn filed(clues: [Clue]) -> Casefile {
   drive.add(["maps"], "key.png", :file(Stamp { size: 1, modified: 0 }))
 
   var casefile = Casefile.new()
-  for each_clue in clues { casefile.add(drive, each_clue) }
+  for each_clue in clues { casefile.add(drive, each_clue.target, each_clue.trace) }
   casefile
 }
 
@@ -40,4 +42,12 @@ test "a trace of a surviving file, or of one off the drive, opens no case" {
   casefile = filed([clue("a", "maps/key.png", "1"), clue("b", "/Volumes/Desk/maps/x.png", "2")])
   expect casefile.cases().is_empty()
   expect casefile.outside == Map.of_pairs([("/Volumes/Desk", 1)])
+}
+
+test "a trace without an extension joins one that has it, or is explained by a survivor" {
+  vague = clue("a", "photo.*", "1", ["photo.jpg", "photo.nef"])
+  expect tally([vague]) == ["photo.* 1"]
+  expect tally([vague, clue("b", "Photo.NEF", "2")]) == ["Photo.NEF 2"]
+  expect tally([vague, clue("b", "photo.csv", "2")]) == ["photo.* 1", "photo.csv 1"]
+  expect tally([clue("a", "maps/KEY.*", "1", ["KEY.png"])]).is_empty()
 }

@@ -2,6 +2,7 @@
 
 pub table Kind | label: Str {
   link         | "dangling link"
+  companion    | "companion"
   gap          | "numbering gap"
 }
 

@@ -9,6 +9,16 @@ fn with_desk(files: [(Str, [u8])] = [], scene: fn()) {
   })
 }
 
+// Returns the drawing's lines that have a verdict, without the branches to their left.
+fn verdicts(arguments: Str = "desk") -> List<Text> {
+  lines = run_command(arguments).stdout
+    .lines()
+    .filter(line => line.contains(" trace") and line.ends_with("]"))
+  lines
+    .filter(line => not line.contains("[missing"))
+    .map(line => Text(line.cut_text("── ").1 else line))
+}
+
 test "dangling links are drawn as the branches that they lead to" with scenarios {
   with_desk([("desk/2024/key.png", "k")], () => {
     file_details.make_symlink("2024/key.png", "desk/fine")
@@ -81,5 +91,35 @@ test "an empty drive, a missing one and a closed pipe" with scenarios {
     process = start_command("desk")
     process.close_output()
     expect process.wait_for_exit(1m) == 141
+  })
+}
+
+test "companions that outlived their file name it" with scenarios {
+  with_desk(
+    [
+      ("desk/__MACOSX/._kept.png", "mac"),
+      ("desk/._logo.ai", "mac"),
+      ("desk/kept.png", "k"),
+      ("desk/kept.xmp", "x"),
+      ("desk/logo.xmp", "x"),
+      ("desk/notes.doc.bak", "same"),
+      ("desk/notes.doc~", "same"),
+      ("desk/ROADS.SHP", "s"),
+      ("desk/ROADS.SHX", "x"),
+      ("desk/wards.shx", "x"),
+    ],
+    () => {
+      expect verdicts()
+        == ["logo.ai  [lost, 2 traces]", "notes.doc  [lost, 1 trace]", "wards.shp  [lost, 1 trace]"]
+    },
+  )
+}
+
+test "a companion that can't be read still names its file" with scenarios {
+  with_desk([("desk/wards.shx", "x")], () => {
+    file_details.chmod("desk/wards.shx", 0)
+    result = run_command("desk")
+    expect result.exit_code == 1 and result.stdout.contains("wards.shp  [lost, 1 trace]")
+    expect result.stdout.ends_with("may hold more traces:\n  wards.shx: access is denied\n")
   })
 }

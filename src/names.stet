@@ -32,6 +32,12 @@ pub fn child(folder: [Text], name: Str) -> Place {
   place
 }
 
+// Returns the name without its extension, and the extension in lowercase, which may be empty.
+pub fn stem_and_extension(name: Str) -> (Str, Text) {
+  (stem, some(extension)) = name.cut_last('.') else return (name, "")
+  if stem == "" { (name, "") } else { (stem, extension.lower_ascii()) }
+}
+
 // Returns text from the drive in a form that can't move the cursor or start a line.
 pub fn printable(text: Str) -> Text { printf.replace_control_chars(text) }
 

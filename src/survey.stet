@@ -1,11 +1,9 @@
 // Runs a whole survey: lists the drive, collects its traces, and judges the names that they give.
 import io
-import ./casefile { Casefile, Clue }
+import ./collecting
 import ./drive { Drive }
-import ./evidence { Fingerprint, Trace }
 import ./findings { Finding }
 import ./listing
-import ./names { Place }
 
 pub data Plan {
   // The absolute path of the drive's top, and those that it has had on other machines.
@@ -21,9 +19,11 @@ pub data Survey {
   findings: List<Finding>,
   // How many traces point off the drive, by the start of their path.
   outside: Map<Text, Int>,
+  // The files that couldn't be read, each with the reason.
+  unopened: Map<Text, Text>,
 }
 
-pub fn Survey.is_complete(self) -> Bool { @drive.unread.is_empty() }
+pub fn Survey.is_complete(self) -> Bool { @drive.unread.is_empty() and @unopened.is_empty() }
 
 pub fn run(top: io.Folder, plan: Plan) -> Survey {
   // Nothing is declared lost, or anything else, inside a folder that couldn't be read.
@@ -41,28 +41,14 @@ pub fn run(top: io.Folder, plan: Plan) -> Survey {
   var drive = Drive.new(plan.home, plan.former_homes)
   listing.fill(edit drive, top, plan.crosses_mounts)
 
-  casefile = collect(drive)
-  judged = casefile.cases().filter_map(case => findings.judge(drive, case.place, case.evidence))
-  Survey { home: plan.home, drive, findings: judged, outside: casefile.outside }
-}
-
-fn collect(drive: Drive) -> Casefile {
-  var casefile = Casefile.new()
-  for folder, contents in drive.folders {
-    for name, entry in contents.entries {
-      if entry is :link(target) { casefile.add(drive, link_clue(folder, name, target)) }
-    }
+  collection = collecting.collect(top, drive)
+  cases = collection.casefile.cases()
+  judged = cases.filter_map(case => findings.judge(drive, case.place, case.evidence))
+  Survey {
+    home: plan.home,
+    drive,
+    findings: judged,
+    outside: collection.casefile.outside,
+    unopened: collection.unopened,
   }
-
-  casefile
-}
-
-fn link_clue(folder: Place, name: Str, target: Str) -> Clue {
-  trace = Trace {
-    fingerprint: Fingerprint { kind: :link, contents: target },
-    source: names.path(names.child(folder, name)),
-    says: "points to {target}",
-  }
-
-  Clue { trace, folder, path: target }
 }

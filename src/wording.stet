@@ -35,6 +35,10 @@ pub fn caveats(survey: Survey) -> List<Caveat> {
       lines: survey.drive.unread.map((place, reason) => "{names.path(place)}: {reason}"),
     },
     Caveat {
+      heading: "Files that couldn't be read, and may hold more traces:",
+      lines: survey.unopened.map((path, reason) => "{path}: {reason}"),
+    },
+    Caveat {
       heading: "Paths off this drive weren't checked. If the drive used to be at one, pass it to --was-at:",
       lines: outside.map(entry => "{entry.key}: {entry.value.with_noun("trace", "traces")}"),
     },
