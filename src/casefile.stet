@@ -94,5 +94,22 @@ pub fn Casefile.cases(self) -> List<Case> {
     if stand_ins.is_empty() { case.stand_ins.clear() }  // This trace knows the whole name.
   }
 
-  cases.values().sorted_by(case => case.place[..])
+  without_settled_guesses(cases.values().sorted_by(case => case.place[..]))
+}
+
+// Leaves out the guess at a numbered folder if other traces lead through that folder. It's then
+// drawn as a missing folder, with their evidence.
+fn without_settled_guesses(take sorted: List<Case>) -> List<Case> {
+  var kept = List<Case>()
+  for case in take sorted {
+    if kept.last() is some(above)
+        and above.evidence.is_only_gaps()
+        and names.is_below(case.place, above.place) {
+      _ = kept.pop()
+    }
+
+    kept.push(case)
+  }
+
+  kept
 }

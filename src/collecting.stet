@@ -4,9 +4,10 @@ import io
 import sha256
 import ./casefile { Casefile, Target }
 import ./companions
-import ./drive { Drive }
+import ./drive { Drive, Listing }
 import ./evidence { Fingerprint, Trace }
 import ./names { Place }
+import ./numbering
 
 pub data Collection {
   casefile: Casefile = Casefile.new(),
@@ -24,6 +25,8 @@ pub fn collect(top: io.Folder, drive: Drive) -> Collection {
         :folder | :other => {}
       }
     }
+
+    collection.add_gaps(drive, folder, listing)
   }
 
   collection
@@ -61,6 +64,20 @@ fn Collection.add_companion(edit self, top: io.Folder, drive: Drive, folder: Pla
   }
 
   @casefile.add(drive, target, trace)
+}
+
+fn Collection.add_gaps(edit self, drive: Drive, folder: Place, listing: Listing) {
+  // A file that has no companion or no backup isn't missing one.
+  numbered = listing.entries.keys().filter(name => companions.owner(name) is none)
+  for gap in numbering.gaps(numbered) {
+    trace = Trace {
+      fingerprint: Fingerprint { kind: :gap, contents: names.path(names.child(folder, gap.name)) },
+      source: names.path(names.child(folder, gap.before)),
+      says: "its series jumps to {gap.after}",
+    }
+
+    @casefile.add(drive, Target { folder: copy folder, path: gap.name, ignores_case: true }, trace)
+  }
 }
 
 // Returns the file's SHA-256 in hex, or notes why it couldn't be read.

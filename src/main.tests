@@ -123,3 +123,27 @@ test "a companion that can't be read still names its file" with scenarios {
     expect result.stdout.ends_with("may hold more traces:\n  wards.shx: access is denied\n")
   })
 }
+
+test "a gap alone is a guess, and stops being one when another trace agrees" with scenarios {
+  with_desk(
+    [
+      ("desk/fig1.png", "1"),
+      ("desk/fig1.png.xmp", "x1"),
+      ("desk/fig3.png", "3"),
+      ("desk/fig3.png.xmp", "x3"),
+      ("desk/fig4.png.xmp", "x4"),
+      ("desk/fig5.png", "5"),
+      ("desk/week1/a", "a"),
+      ("desk/week4/a", "a"),
+    ],
+    () => {
+      file_details.make_symlink("week3/b", "desk/b")
+      expect verdicts() == [
+        "fig2.png  [guess, 1 trace]",
+        "fig4.png  [lost, 2 traces]",
+        "week2  [guess, 1 trace]",
+        "b  [lost, 1 trace]",
+      ]
+    },
+  )
+}

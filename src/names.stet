@@ -32,6 +32,10 @@ pub fn child(folder: [Text], name: Str) -> Place {
   place
 }
 
+pub fn is_below(place: [Text], folder: [Text]) -> Bool {
+  place.size > folder.size and place[..folder.size] == folder
+}
+
 // Returns the name without its extension, and the extension in lowercase, which may be empty.
 pub fn stem_and_extension(name: Str) -> (Str, Text) {
   (stem, some(extension)) = name.cut_last('.') else return (name, "")
