@@ -8,6 +8,8 @@ import ./drive { Drive, Listing }
 import ./evidence { Fingerprint, Trace }
 import ./names { Place }
 import ./numbering
+import ./projects
+import ./scanning
 
 pub data Collection {
   casefile: Casefile = Casefile.new(),
@@ -18,10 +20,11 @@ pub data Collection {
 pub fn collect(top: io.Folder, drive: Drive) -> Collection {
   var collection = Collection {}
   for folder, listing in drive.folders {
+    if names.is_machinery(folder) { continue }
     for name, entry in listing.entries {
       match entry {
         :link(target) => collection.add_link(drive, folder, name, target)
-        :file(_) => collection.add_companion(top, drive, folder, name)
+        :file(_) => collection.add_file(top, drive, folder, name)
         :folder | :other => {}
       }
     }
@@ -42,8 +45,50 @@ fn Collection.add_link(edit self, drive: Drive, folder: Place, name: Str, target
   @casefile.add(drive, Target { folder, path: target }, trace)
 }
 
-fn Collection.add_companion(edit self, top: io.Folder, drive: Drive, folder: Place, name: Str) {
-  owner = companions.owner(name) else return
+fn Collection.add_file(edit self, top: io.Folder, drive: Drive, folder: Place, name: Str) {
+  source = names.path(names.child(folder, name))
+  if companions.owner(name) is some(owner) {
+    @add_companion(top, drive, folder, source, owner)
+  } else if scanning.syntax_of(name) is some(syntax) {
+    @add_project(top, drive, folder, source, syntax)
+  }
+}
+
+fn Collection.add_project(
+  edit self,
+  top: io.Folder,
+  drive: Drive,
+  folder: Place,
+  source: Str,
+  syntax: scanning.Syntax,
+) {
+  var reader = projects.Reader.new(syntax)
+  contents = @checksum(top, source, chunk => reader.add(chunk)) else return
+  for reference in take reader.finish() {
+    target = Target {
+      folder: copy folder,
+      path: reference.path,
+      stand_ins: reference.stand_ins,
+      ignores_case: true,
+    }
+
+    fingerprint = Fingerprint { kind: :project, contents: copy contents }
+    @casefile.add(drive, target, Trace {
+      fingerprint,
+      source: copy source,
+      says: "refers to {reference.written}",
+    })
+  }
+}
+
+fn Collection.add_companion(
+  edit self,
+  top: io.Folder,
+  drive: Drive,
+  folder: Place,
+  source: Str,
+  owner: companions.Owner,
+) {
   target = Target {
     folder: companions.owners_folder(folder),
     path: owner.name,
@@ -55,8 +100,12 @@ fn Collection.add_companion(edit self, top: io.Folder, drive: Drive, folder: Pla
 
   // The name is the trace, so it stands even if the file can't be read. Its bytes only tell copies
   // apart.
-  source = names.path(names.child(folder, name))
-  contents = if owner.is_boilerplate { source } else { @checksum(top, source) else name }
+  contents = if owner.is_boilerplate {
+    source
+  } else {
+    @checksum(top, source, _ => {}) else owner.role
+  }
+
   trace = Trace {
     fingerprint: Fingerprint { kind: :companion, contents },
     source,
@@ -80,10 +129,14 @@ fn Collection.add_gaps(edit self, drive: Drive, folder: Place, listing: Listing)
   }
 }
 
-// Returns the file's SHA-256 in hex, or notes why it couldn't be read.
-fn Collection.checksum(edit self, top: io.Folder, path: Str) -> Text? {
+// Passes the file's bytes to `each` and returns their SHA-256 in hex, or notes why it couldn't be
+// read.
+fn Collection.checksum(edit self, top: io.Folder, path: Str, each: fn([u8])) -> Text? {
   var hash = sha256.Sha256.new()
-  top.open(path).read_with(chunk => hash.add(chunk)) catch e {
+  top.open(path).read_with(chunk => {
+    hash.add(chunk)
+    each(chunk)
+  }) catch e {
     @unopened[path] = "{e.reason}"
     return none
   }

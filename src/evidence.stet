@@ -3,6 +3,7 @@
 pub table Kind | label: Str {
   link         | "dangling link"
   companion    | "companion"
+  project      | "project"
   gap          | "numbering gap"
 }
 

@@ -3,22 +3,35 @@
 // Exits with 0 after a full survey, 1 if part of the drive couldn't be read, 2 if the survey
 // couldn't start, and 3 if a report couldn't be written.
 import cli
+import error
 import io
 import ./drawing
+import ./references
 import ./survey { Plan, Survey }
 
 // Reconstructs the names of deleted files from the traces left around them.
 data Options {
   drive: cli.File,     // the folder to survey
+  was_at: List<Text>,  // a path that projects know the drive by, such as /Volumes/Desk or G:
   cross_mounts: Bool,  // also survey other disks that are mounted inside it
 }
 
-Options is cli.Cli { drive as "DRIVE" }
+Options is cli.Cli { drive as "DRIVE", was_at as "--was-at PATH" }
+
+// Returns the path as projects' references are written, or none if it isn't absolute.
+fn former_home(given: Str) -> Text? {
+  path = try references.linux_path(given)
+  if path.starts_with("/") { path } else { none }
+}
 
 fn run_survey(options: Options) -> Survey {
+  former_homes = options.was_at.map(given => {
+    former_home(given) else fail error.other("--was-at needs an absolute path")
+  })
+
   top = io.Folder.open_to_read(options.drive.path())
-  plan = Plan { home: io.real_path(options.drive.path()), crosses_mounts: options.cross_mounts }
-  survey.run(top, plan)
+  home = io.real_path(options.drive.path())
+  survey.run(top, Plan { home, former_homes, crosses_mounts: options.cross_mounts })
 }
 
 fn main() -> u8 {

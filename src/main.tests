@@ -147,3 +147,34 @@ test "a gap alone is a guess, and stops being one when another trace agrees" wit
     },
   )
 }
+
+test "a project's references merge with other traces, and its copies count once" with scenarios {
+  poster = `<image href="art/north.png"/><image href="art/north.png#b"/><image href="ART/Key.png"/>`
+  with_desk(
+    [
+      ("desk/art/key.png", "k"),
+      ("desk/art/north.png.xmp", "x"),
+      ("desk/poster.svg", poster),
+      ("desk/poster copy.svg", poster),
+      ("desk/readme.md", "![](art/north.png)"),
+      ("desk/node_modules/x/readme.md", "![](badge.png)"),
+    ],
+    () => expect verdicts() == ["north.png  [lost, 3 traces]"],
+  )
+}
+
+test "paths from other machines are followed once --was-at says where the drive was"
+    with scenarios {
+  with_desk(
+    [
+      ("desk/mac.svg", `<image href="file:///Volumes/Desk/a%20b.png"/>`),
+      ("desk/windows.sla", `<PAGEOBJECT PFILE="G:\a b.png"/>`),
+    ],
+    () => {
+      expect verdicts().is_empty()
+      expect verdicts("desk --was-at /Volumes/Desk/ --was-at g:") == ["a b.png  [lost, 2 traces]"]
+      expect run_command("desk --was-at Desk")
+        == CommandResult { exit_code: 2, stderr: "used-to-be: --was-at needs an absolute path\n" }
+    },
+  )
+}

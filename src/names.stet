@@ -36,6 +36,14 @@ pub fn is_below(place: [Text], folder: [Text]) -> Bool {
   place.size > folder.size and place[..folder.size] == folder
 }
 
+// Whether the folder is one that a program keeps for itself. The paths and numbers in there aren't
+// about the desk's files.
+pub fn is_machinery(folder: [Text]) -> Bool {
+  folder.any(
+    name => name is ".git" | ".hg" | ".svn" | "node_modules" | "site-packages" | "__pycache__"
+  )
+}
+
 // Returns the name without its extension, and the extension in lowercase, which may be empty.
 pub fn stem_and_extension(name: Str) -> (Str, Text) {
   (stem, some(extension)) = name.cut_last('.') else return (name, "")
