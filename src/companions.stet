@@ -68,6 +68,11 @@ pub fn owner(name: Str) -> Owner? {
   Owner { name: "{base}.{sibling.usual}", role: sibling.role, stand_ins }
 }
 
+// Returns the names that a picture or a video with this stem may have.
+pub fn media_names(stem: Str) -> List<Text> {
+  "{photos} {videos}".words().map(extension => "{stem}.{extension}")
+}
+
 // Returns the folder that holds the files of the companions in `folder`. A Mac's zip archive keeps
 // them in a tree of their own.
 pub fn owners_folder(folder: [Text]) -> List<Text> { folder.filter(name => name != "__MACOSX") }
