@@ -1,6 +1,6 @@
 // Follows each trace to the place that it points to, and merges those that point to the same one.
 import ./drive { Drive }
-import ./evidence { Evidence, Trace }
+import ./evidence { Evidence, Preview, Trace }
 import ./names { Place }
 
 // The file that a trace points to. A relative path starts at `folder`. Where the trace doesn't give
@@ -11,6 +11,8 @@ pub data Target {
   stand_ins: List<Text> = [],
   ignores_case: Bool = false,
 }
+
+pub fn Target.is_on(self, drive: Drive) -> Bool { drive.resolve(@folder, @path) is :inside(_) }
 
 pub fn Target.survives(self, drive: Drive) -> Bool {
   drive.resolve(@folder, @path) is :inside(place) and @survives_at(drive, place)
@@ -24,8 +26,8 @@ fn Target.survives_at(self, drive: Drive, place: [Text]) -> Bool {
     or @stand_ins.any(other => drive.spelling(folder, other) is not none)
 }
 
-// All the evidence for one name that wasn't seen on the drive.
-pub data Case { place: Place, stand_ins: List<Text>, evidence: Evidence }
+// All the evidence for one name that wasn't seen on the drive, and its largest preview.
+pub data Case { place: Place, stand_ins: List<Text>, evidence: Evidence, preview: Preview? = none }
 
 data Pointer { trace: Trace, place: Place, stand_ins: List<Text> }
 
@@ -91,6 +93,10 @@ pub fn Casefile.cases(self) -> List<Case> {
     })
 
     case.evidence.add(pointer.trace)
+    if pointer.trace.preview is some(preview) and preview.bytes > (case.preview?.bytes else 0) {
+      case.preview = preview
+    }
+
     if stand_ins.is_empty() { case.stand_ins.clear() }  // This trace knows the whole name.
   }
 

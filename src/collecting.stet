@@ -1,15 +1,19 @@
-// Collects the traces from the files that survive on the drive.
+// Collects the traces from the files that survive on the drive, and from thumbnail caches.
 import codec
 import io
 import sha256
 import ./casefile { Casefile, Target }
-import ./companions
+import ./companions { Owner }
 import ./drive { Drive, Listing }
-import ./evidence { Fingerprint, Trace }
+import ./evidence { Fingerprint, Preview, Trace }
 import ./names { Place }
 import ./numbering
 import ./projects
-import ./scanning
+import ./scanning { Syntax }
+import ./thumbnails { Label, Subject }
+
+// A desktop's folder of thumbnails, off the drive. The user's own is mostly about other disks.
+pub data Cache { folder: io.Folder, is_users_own: Bool }
 
 pub data Collection {
   casefile: Casefile = Casefile.new(),
@@ -17,80 +21,80 @@ pub data Collection {
   unopened: Map<Text, Text> = Map(),
 }
 
-pub fn collect(top: io.Folder, drive: Drive) -> Collection {
+// A surviving name. `path` is that of `name` in `folder`.
+data Source { top: read io.Folder, folder: read Place, name: Str, path: Text }
+
+pub fn collect(top: io.Folder, drive: Drive, caches: [Cache]) -> Collection {
   var collection = Collection {}
   for folder, listing in drive.folders {
     if names.is_machinery(folder) { continue }
     for name, entry in listing.entries {
+      source = Source { top, folder, name, path: names.path(names.child(folder, name)) }
       match entry {
-        :link(target) => collection.add_link(drive, folder, name, target)
-        :file(_) => collection.add_file(top, drive, folder, name)
+        :link(target) => collection.add_link(drive, source, target)
+        :file(stamp) => collection.add_file(drive, source, stamp.size)
         :folder | :other => {}
       }
     }
 
-    collection.add_gaps(drive, folder, listing)
+    if not thumbnails.is_store(folder) { collection.add_gaps(drive, folder, listing) }
   }
+
+  for index, cache in caches { collection.add_cache(drive, cache, index) }
 
   collection
 }
 
-fn Collection.add_link(edit self, drive: Drive, folder: Place, name: Str, target: Str) {
-  trace = Trace {
-    fingerprint: Fingerprint { kind: :link, contents: target },
-    source: names.path(names.child(folder, name)),
-    says: "points to {target}",
-  }
-
-  @casefile.add(drive, Target { folder, path: target }, trace)
+fn Collection.add_link(edit self, drive: Drive, source: Source, target: Str) {
+  fingerprint = Fingerprint { kind: :link, contents: target }
+  trace = Trace { fingerprint, source: source.path, says: "points to {target}" }
+  @casefile.add(drive, Target { folder: source.folder, path: target }, trace)
 }
 
-fn Collection.add_file(edit self, top: io.Folder, drive: Drive, folder: Place, name: Str) {
-  source = names.path(names.child(folder, name))
-  if companions.owner(name) is some(owner) {
-    @add_companion(top, drive, folder, source, owner)
-  } else if scanning.syntax_of(name) is some(syntax) {
-    @add_project(top, drive, folder, source, syntax)
+fn Collection.add_file(edit self, drive: Drive, source: Source, size: Int) {
+  if thumbnails.has_cache_name(source.name) {
+    label = @read_label(source.top, source.path, source.path) else return
+    base = if label.path.starts_with("/") {
+      []
+    } else {
+      thumbnails.shared_base(source.folder) else return
+    }
+
+    preview = Preview { cache: none, path: source.path, bytes: size }
+    @casefile.add(
+      drive,
+      Target { folder: base, path: label.path },
+      trace_of(label, source.path, preview),
+    )
+  } else if companions.owner(source.name) is some(owner) {
+    @add_companion(drive, source, owner)
+  } else if thumbnails.subject(source.folder, source.name) is some(subject) {
+    @add_thumbnail(drive, source, subject, size)
+  } else if scanning.syntax_of(source.name) is some(syntax) {
+    @add_project(drive, source, syntax)
   }
 }
 
-fn Collection.add_project(
-  edit self,
-  top: io.Folder,
-  drive: Drive,
-  folder: Place,
-  source: Str,
-  syntax: scanning.Syntax,
-) {
+fn Collection.add_project(edit self, drive: Drive, source: Source, syntax: Syntax) {
   var reader = projects.Reader.new(syntax)
-  contents = @checksum(top, source, chunk => reader.add(chunk)) else return
+  contents = @checksum(source, chunk => reader.add(chunk)) else return
   for reference in take reader.finish() {
     target = Target {
-      folder: copy folder,
+      folder: copy source.folder,
       path: reference.path,
       stand_ins: reference.stand_ins,
       ignores_case: true,
     }
 
     fingerprint = Fingerprint { kind: :project, contents: copy contents }
-    @casefile.add(drive, target, Trace {
-      fingerprint,
-      source: copy source,
-      says: "refers to {reference.written}",
-    })
+    trace = Trace { fingerprint, source: source.path, says: "refers to {reference.written}" }
+    @casefile.add(drive, target, trace)
   }
 }
 
-fn Collection.add_companion(
-  edit self,
-  top: io.Folder,
-  drive: Drive,
-  folder: Place,
-  source: Str,
-  owner: companions.Owner,
-) {
+fn Collection.add_companion(edit self, drive: Drive, source: Source, owner: Owner) {
   target = Target {
-    folder: companions.owners_folder(folder),
+    folder: companions.owners_folder(source.folder),
     path: owner.name,
     stand_ins: owner.stand_ins,
     ignores_case: true,
@@ -101,18 +105,74 @@ fn Collection.add_companion(
   // The name is the trace, so it stands even if the file can't be read. Its bytes only tell copies
   // apart.
   contents = if owner.is_boilerplate {
-    source
+    source.path
   } else {
-    @checksum(top, source, _ => {}) else owner.role
+    @checksum(source, _ => {}) else owner.role
   }
 
-  trace = Trace {
-    fingerprint: Fingerprint { kind: :companion, contents },
-    source,
-    says: "{owner.role} for {owner.name}",
-  }
-
+  fingerprint = Fingerprint { kind: :companion, contents }
+  trace = Trace { fingerprint, source: source.path, says: "{owner.role} for {owner.name}" }
   @casefile.add(drive, target, trace)
+}
+
+fn Collection.add_thumbnail(edit self, drive: Drive, source: Source, subject: Subject, size: Int) {
+  target = Target {
+    folder: subject.folder,
+    path: subject.name,
+    stand_ins: subject.stand_ins,
+    ignores_case: true,
+  }
+
+  @casefile.add(drive, target, Trace {
+    // All the sizes of one file's thumbnail are copies of one trace.
+    fingerprint: Fingerprint { kind: :thumbnail, contents: names.path(subject.folder) },
+    source: source.path,
+    says: "shows {subject.name}",
+    preview: Preview { cache: none, path: source.path, bytes: size },
+  })
+}
+
+fn Collection.add_cache(edit self, drive: Drive, cache: Cache, index: Size) {
+  folder = cache.folder
+  entries = folder.walk(enter: _ => true, on_failure: (path, e) => {
+    @unopened[folder.name_of(path)] = "{e.reason}"
+  }) catch e {
+    @unopened[folder.name] = "{e.reason}"
+    return
+  }
+
+  for entry in entries {
+    name = entry.name.cut_last('/').1 else entry.name
+    if entry.stat.kind is not :file or not thumbnails.has_cache_name(name) { continue }
+
+    shown = folder.name_of(entry.name)
+    label = @read_label(folder, entry.name, shown) else continue
+    target = Target { folder: [], path: label.path }
+    if not label.path.starts_with("/") or (cache.is_users_own and not target.is_on(drive)) {
+      continue
+    }
+
+    preview = Preview { cache: index, path: entry.name, bytes: entry.stat.size }
+    @casefile.add(drive, target, trace_of(label, shown, preview))
+  }
+}
+
+fn Collection.read_label(edit self, folder: io.Folder, path: Str, shown: Str) -> Label? {
+  thumbnails.read_label(folder.read(path) catch e {
+    @unopened[shown] = "{e.reason}"
+    return none
+  })
+}
+
+fn trace_of(label: Label, source: Str, preview: Preview) -> Trace {
+  version = if label.modified is some(time) { "{time}" } else { "undated" }
+  Trace {
+    // All the sizes of one version's thumbnail are copies of one trace, in whichever cache.
+    fingerprint: Fingerprint { kind: :thumbnail, contents: version },
+    source,
+    says: "shows {label.path}",
+    preview: if label.is_blank { none } else { preview },
+  }
 }
 
 fn Collection.add_gaps(edit self, drive: Drive, folder: Place, listing: Listing) {
@@ -131,13 +191,13 @@ fn Collection.add_gaps(edit self, drive: Drive, folder: Place, listing: Listing)
 
 // Passes the file's bytes to `each` and returns their SHA-256 in hex, or notes why it couldn't be
 // read.
-fn Collection.checksum(edit self, top: io.Folder, path: Str, each: fn([u8])) -> Text? {
+fn Collection.checksum(edit self, source: Source, each: fn([u8])) -> Text? {
   var hash = sha256.Sha256.new()
-  top.open(path).read_with(chunk => {
+  source.top.open(source.path).read_with(chunk => {
     hash.add(chunk)
     each(chunk)
   }) catch e {
-    @unopened[path] = "{e.reason}"
+    @unopened[source.path] = "{e.reason}"
     return none
   }
 

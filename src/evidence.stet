@@ -4,14 +4,23 @@ pub table Kind | label: Str {
   link         | "dangling link"
   companion    | "companion"
   project      | "project"
+  thumbnail    | "thumbnail"
   gap          | "numbering gap"
 }
 
-// What a trace has in common with its copies, and with no other trace.
+// What a trace has in common with its copies, and with no other trace of the same file.
 pub data Fingerprint { kind: Kind, contents: Text }
 
-// `source` is the path of the surviving file that holds the trace, and `says` is what it says.
-pub data Trace { fingerprint: Fingerprint, source: Text, says: Text }
+// A surviving picture of the file. It's in the thumbnail cache with this position, or on the drive.
+pub data Preview { cache: Size?, path: Text, bytes: Int }
+
+pub data Trace {
+  fingerprint: Fingerprint,
+  // The path of the surviving file that holds the trace, and what it says.
+  source: Text,
+  says: Text,
+  preview: Preview? = none,
+}
 
 // A trace, and the other files that hold a copy of it.
 pub data Citation { trace: Trace, copies: Set<Text> = Set() }

@@ -5,23 +5,52 @@
 import cli
 import error
 import io
+import settings
+import ./collecting { Cache }
 import ./drawing
 import ./references
 import ./survey { Plan, Survey }
 
 // Reconstructs the names of deleted files from the traces left around them.
 data Options {
-  drive: cli.File,     // the folder to survey
+  drive: cli.File,  // the folder to survey
   was_at: List<Text>,  // a path that projects know the drive by, such as /Volumes/Desk or G:
+  thumbnails: List<cli.File>,  // a thumbnail cache to read besides your own
   cross_mounts: Bool,  // also survey other disks that are mounted inside it
 }
 
-Options is cli.Cli { drive as "DRIVE", was_at as "--was-at PATH" }
+Options is cli.Cli {
+  drive as "DRIVE", was_at as "--was-at PATH", thumbnails as "--thumbnails FOLDER"
+}
 
 // Returns the path as projects' references are written, or none if it isn't absolute.
 fn former_home(given: Str) -> Text? {
   path = try references.linux_path(given)
   if path.starts_with("/") { path } else { none }
+}
+
+// A cache that's on the drive is left out, since the survey comes across it anyway.
+fn open_caches(options: Options) -> List<Cache> {
+  var caches = List<Cache>()
+  for given in options.thumbnails {
+    folder = io.Folder.open_to_read(given.path())
+    if not io.is_within(given.path(), options.drive.path()) {
+      caches.push(Cache { folder, is_users_own: false })
+    }
+  }
+
+  own = settings.path("XDG_CACHE_HOME/thumbnails")
+    else settings.path("HOME/.cache/thumbnails")
+    else return caches
+  {
+    if io.exists(own) and not io.is_within(own, options.drive.path()) {
+      caches.push(Cache { folder: io.Folder.open_to_read(own), is_users_own: true })
+    }
+  } catch e {
+    io.print_error("used-to-be: going on without your thumbnails: {e}")
+  }
+
+  caches
 }
 
 fn run_survey(options: Options) -> Survey {
@@ -31,7 +60,11 @@ fn run_survey(options: Options) -> Survey {
 
   top = io.Folder.open_to_read(options.drive.path())
   home = io.real_path(options.drive.path())
-  survey.run(top, Plan { home, former_homes, crosses_mounts: options.cross_mounts })
+  survey.run(top, open_caches(options), Plan {
+    home,
+    former_homes,
+    crosses_mounts: options.cross_mounts,
+  })
 }
 
 fn main() -> u8 {

@@ -1,6 +1,7 @@
 // These tests run the real main on a simulated machine, whose drive is /here/desk.
 import file_details
 import server/scenarios { CommandResult, run_command, start_command }
+import ./samples
 
 fn with_desk(files: [(Str, [u8])] = [], scene: fn()) {
   scenarios.run(main, autostart: false, files: files, () => {
@@ -177,4 +178,39 @@ test "paths from other machines are followed once --was-at says where the drive 
         == CommandResult { exit_code: 2, stderr: "used-to-be: --was-at needs an absolute path\n" }
     },
   )
+}
+
+const hashed = "0123456789abcdef0123456789abcdef.png"
+
+test "thumbnails name their files, from the drive and from caches" with scenarios {
+  with_desk(
+    [
+      ("/home/jo/.cache/thumbnails/normal/{hashed}", samples.thumbnail("file:///here/desk/a.psd")),
+      (
+        "/home/jo/.cache/thumbnails/large/{hashed}",
+        samples.thumbnail("file:///here/desk/a.psd", width: 256),
+      ),
+      ("/home/jo/.cache/thumbnails/x-large/{hashed}", samples.thumbnail("file:///private/x.png")),
+      ("theirs/{hashed}", samples.thumbnail("file:///here/desk/b.psd")),
+      ("desk/art/.sh_thumbnails/normal/{hashed}", samples.thumbnail("./c.psd")),
+      ("desk/@eaDir/d1.psd/SYNOPHOTO_THUMB_M.jpg", "m"),
+      ("desk/@eaDir/d1.psd/SYNOPHOTO_THUMB_XL.jpg", "xl"),
+      ("desk/@eaDir/d3.psd/SYNOPHOTO_THUMB_M.jpg", "m"),
+      ("desk/d3.psd", "d"),
+    ],
+    () => {
+      expect verdicts("HOME=/home/jo desk --thumbnails theirs")
+        == ["a.psd", "c.psd", "b.psd", "d1.psd"].map(name => "{name}  [lost, 1 trace]")
+      expect not run_command("HOME=/home/jo desk").stdout.contains("private")
+      expect run_command("desk --thumbnails nowhere").exit_code == 2
+    },
+  )
+}
+
+test "the survey goes on if the user's own cache can't be opened" with scenarios {
+  with_desk([("/home/jo/.cache/thumbnails/x", "")], () => {
+    file_details.chmod("/home/jo/.cache", 0)
+    result = run_command("HOME=/home/jo desk")
+    expect result.exit_code == 0 and result.stderr.contains("going on without your thumbnails")
+  })
 }

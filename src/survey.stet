@@ -1,6 +1,6 @@
 // Runs a whole survey: lists the drive, collects its traces, and judges the names that they give.
 import io
-import ./collecting
+import ./collecting { Cache }
 import ./drive { Drive }
 import ./findings { Finding }
 import ./listing
@@ -25,7 +25,7 @@ pub data Survey {
 
 pub fn Survey.is_complete(self) -> Bool { @drive.unread.is_empty() and @unopened.is_empty() }
 
-pub fn run(top: io.Folder, plan: Plan) -> Survey {
+pub fn run(top: io.Folder, caches: [Cache], plan: Plan) -> Survey {
   // Nothing is declared lost, or anything else, inside a folder that couldn't be read.
   claim if succeeds {
     every finding in result.findings {
@@ -41,9 +41,9 @@ pub fn run(top: io.Folder, plan: Plan) -> Survey {
   var drive = Drive.new(plan.home, plan.former_homes)
   listing.fill(edit drive, top, plan.crosses_mounts)
 
-  collection = collecting.collect(top, drive)
+  collection = collecting.collect(top, drive, caches)
   cases = collection.casefile.cases()
-  judged = cases.filter_map(case => findings.judge(drive, case.place, case.evidence))
+  judged = cases.filter_map(case => findings.judge(drive, case))
   Survey {
     home: plan.home,
     drive,
