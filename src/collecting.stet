@@ -5,7 +5,7 @@ import sha256
 import ./casefile { Casefile, Target }
 import ./companions { Owner }
 import ./drive { Drive, Listing }
-import ./evidence { Fingerprint, Preview, Trace }
+import ./evidence { Facts, Fingerprint, Preview, Trace }
 import ./names { Place }
 import ./numbering
 import ./projects
@@ -171,6 +171,7 @@ fn trace_of(label: Label, source: Str, preview: Preview) -> Trace {
     fingerprint: Fingerprint { kind: :thumbnail, contents: version },
     source,
     says: "shows {label.path}",
+    facts: Facts { size: label.size, modified: label.modified },
     preview: if label.is_blank { none } else { preview },
   }
 }

@@ -28,6 +28,7 @@ pub fn draw(survey: Survey) -> Text {
     add_line(edit out, "{start}{slash}  [{finding.verdict.label}, {wording.weight(finding)}]")
 
     margin = "{rails.join("")}{if has_children { "│ " } else { "  " }}"
+    for lead in finding.leads { add_line(edit out, "{margin}→ {wording.lead(lead)}") }
     for _, cited in finding.evidence.citations {
       add_line(edit out, "{margin}· {wording.citation(cited)}")
     }

@@ -14,11 +14,15 @@ pub data Fingerprint { kind: Kind, contents: Text }
 // A surviving picture of the file. It's in the thumbnail cache with this position, or on the drive.
 pub data Preview { cache: Size?, path: Text, bytes: Int }
 
+// What a trace records of the file itself. `modified` is in seconds since 1970.
+pub data Facts { size: Int? = none, modified: Int? = none }
+
 pub data Trace {
   fingerprint: Fingerprint,
   // The path of the surviving file that holds the trace, and what it says.
   source: Text,
   says: Text,
+  facts: Facts = Facts {},
   preview: Preview? = none,
 }
 

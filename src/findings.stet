@@ -2,12 +2,15 @@
 import ./casefile { Case }
 import ./drive { Drive }
 import ./evidence { Evidence, Preview }
+import ./leads { Lead }
 import ./names { Place }
 
-pub table Verdict | label: Str | plural: Str {
-  lost            | "lost"     | "lost"
-  guess           | "guess"    | "guesses"
-  unknown         | "unknown"  | "unknown"
+pub table Verdict | label: Str    | plural: Str {
+  lost            | "lost"        | "lost"
+  maybe_moved     | "maybe moved" | "maybe moved"
+  moved           | "moved"       | "moved"
+  guess           | "guess"       | "guesses"
+  unknown         | "unknown"     | "unknown"
 }
 
 // Only `judge` makes one, so every name in a report has been through it.
@@ -15,11 +18,12 @@ pub type Finding {
   pub readonly place: Place,
   pub readonly evidence: Evidence,
   pub readonly preview: Preview?,
+  pub readonly leads: List<Lead>,
   pub readonly verdict: Verdict,
 }
 
 // Returns none if the place isn't missing after all.
-pub fn judge(drive: Drive, case: Case) -> Finding? {
+pub fn judge(drive: Drive, case: Case, leads: List<Lead>) -> Finding? {
   // A file that's there is never reported, and one that isn't always is.
   claim (result is none) == drive.was_seen(case.place)
   claim if result is some(finding) {
@@ -37,11 +41,22 @@ pub fn judge(drive: Drive, case: Case) -> Finding? {
       == every _, citation in case.evidence.citations { citation.trace.fingerprint.kind is :gap }
   }
 
+  // A file has moved only if a lead proves it, and is lost only if no lead so much as hints at it.
+  claim if result is some(finding) and finding.verdict is :lost | :maybe_moved | :moved {
+    (finding.verdict is :moved) == (any lead in leads { lead.basis.is_proof() })
+      and (finding.verdict is :lost) == every lead in leads { lead.basis is :other_contents }
+  }
+
   verdict: Verdict = match drive.standing(case.place) {
     :present => return none
     :hidden => :unknown
-    :absent => if case.evidence.is_only_gaps() { :guess } else { :lost }
+    :absent => if case.evidence.is_only_gaps() { :guess } else { whereabouts(leads) }
   }
 
-  Finding { place: case.place, evidence: case.evidence, preview: case.preview, verdict }
+  Finding { place: case.place, evidence: case.evidence, preview: case.preview, leads, verdict }
+}
+
+fn whereabouts(leads: [Lead]) -> Verdict {
+  if leads.any(lead => lead.basis.is_proof()) { return :moved }
+  if leads.any(lead => lead.basis.is_hint()) { :maybe_moved } else { :lost }
 }

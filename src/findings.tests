@@ -13,7 +13,7 @@ fn verdict_on(path: Str, kinds: [Kind]) -> Verdict? {
 
   var evidence = Evidence.new(traces[0])
   for trace in traces[1..] { evidence.add(trace) }
-  judge(drive, Case { place: names.split(path), stand_ins: [], evidence })?.verdict
+  judge(drive, Case { place: names.split(path), stand_ins: [], evidence }, [])?.verdict
 }
 
 expect verdict_on("a.png", [:link]) == :lost

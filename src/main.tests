@@ -214,3 +214,28 @@ test "the survey goes on if the user's own cache can't be opened" with scenarios
     expect result.exit_code == 0 and result.stderr.contains("going on without your thumbnails")
   })
 }
+
+test "an absent file is looked for elsewhere on the drive" with scenarios {
+  with_desk([("desk/new/a.png", "aaa"), ("desk/new/b.png", "b"), ("desk/new/c.png", "cc")], () => {
+    modified = (io.stat("desk/new/a.png") else panic("it was just made")).modified.seconds
+    io.make_folders("cache/large")
+    io.save("cache/{hashed}", samples.thumbnail("file:///here/desk/a.png", 3, modified))
+    io.save("cache/large/{hashed}", samples.thumbnail("file:///here/desk/c.png", 9, modified))
+    file_details.make_symlink("b.png", "desk/link")
+    expect run_command("desk --thumbnails cache").stdout == """
+      /here/desk
+      ├── a.png  [moved, 1 trace]
+      │     → moved to new/a.png: the same name, size and time
+      │     · thumbnail cache/{hashed}: shows /here/desk/a.png
+      ├── b.png  [maybe moved, 1 trace]
+      │     → maybe moved to new/b.png: the same name
+      │     · dangling link link: points to b.png
+      └── c.png  [lost, 1 trace]
+            → probably not new/c.png: the same name, but other contents
+            · thumbnail cache/large/{hashed}: shows /here/desk/c.png
+
+      1 lost, 1 maybe moved, 1 moved.
+
+      """
+  })
+}

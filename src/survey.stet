@@ -4,6 +4,7 @@ import ./collecting { Cache }
 import ./drive { Drive }
 import ./findings { Finding }
 import ./listing
+import ./moves
 
 pub data Plan {
   // The absolute path of the drive's top, and those that it has had on other machines.
@@ -43,7 +44,8 @@ pub fn run(top: io.Folder, caches: [Cache], plan: Plan) -> Survey {
 
   collection = collecting.collect(top, drive, caches)
   cases = collection.casefile.cases()
-  judged = cases.filter_map(case => findings.judge(drive, case))
+  index = moves.Index.new(drive, cases)
+  judged = cases.filter_map(case => findings.judge(drive, case, index.leads(case)))
   Survey {
     home: plan.home,
     drive,

@@ -2,6 +2,7 @@
 // they are, so each report has to escape them.
 import ./evidence { Citation }
 import ./findings { Finding, Verdict }
+import ./leads { Lead }
 import ./names
 import ./survey { Survey }
 
@@ -12,6 +13,10 @@ pub fn citation(cited: Citation) -> Text {
   line = "{trace.fingerprint.kind.label} {trace.source}: {trace.says}"
   if cited.copies.is_empty() { return line }
   "{line} (counted once with {cited.copies.keys().join(", ")})"
+}
+
+pub fn lead(found: Lead) -> Text {
+  "{found.basis.words} {names.path(found.place)}: {found.basis.reason}"
 }
 
 pub fn totals(survey: Survey) -> Text {

@@ -1,0 +1,116 @@
+// Looks for absent files elsewhere on the drive.
+import ./casefile { Case }
+import ./drive { Drive, Stamp }
+import ./evidence { Facts }
+import ./leads { Candidate, Lead }
+import ./names { Place }
+import ./thumbnails
+
+// A name such as index.html may be everywhere, so only this many leads are kept for a file. The
+// narrower traits make sure that the best are among them.
+const max_leads = 3
+
+// Something that an absent file and a survivor may share. Names are given by their keys.
+type Trait =
+  | name(Text)
+  | name_in_folder(Text, Text)
+  | name_and_size(Text, Int)
+  | name_and_stamp(Text, Stamp)
+  | extension_and_stamp(Text, Stamp)
+
+data Survivor { place: Place, stamp: Stamp? }
+
+// The first few survivors with each trait that some absent file has.
+pub type Index { survivors: Map<Trait, List<Survivor>> }
+
+pub fn Index.new(drive: Drive, cases: [Case]) -> Index {
+  var survivors = Map<Trait, List<Survivor>>()
+  for case in cases {
+    for wanted in take traits_of_case(case) { survivors[wanted] = [] }
+  }
+
+  for folder, listing in drive.folders {
+    if names.is_machinery(folder) or thumbnails.is_store(folder) { continue }
+    for name, entry in listing.entries {
+      if entry is :link(_) | :other { continue }
+      stamp = if entry is :file(its) { its } else { none }
+      for shared in traits(folder, name, stamp?.size, stamp?.modified) {
+        if edit survivors.get(shared) is some(few) and few.size < max_leads {
+          few.push(Survivor { place: names.child(folder, name), stamp })
+        }
+      }
+    }
+  }
+
+  Index { survivors }
+}
+
+// Returns the survivors that the case's file may have become, with the likeliest first.
+pub fn Index.leads(self, case: Case) -> List<Lead> {
+  keys = names_of(case).map(name => names.key(name))
+  recorded = facts_of(case)
+
+  var found = List<Lead>()
+  for shared in traits_of_case(case) {
+    few = @survivors[shared]
+    for survivor in few {
+      candidate = Candidate {
+        has_same_name: keys.has(names.key(survivor.place[survivor.place.size - 1])),
+        stamp: survivor.stamp,
+        has_rare_stamp: shared is :extension_and_stamp(_, _) and few.size == 1,
+      }
+
+      if leads.compare(recorded, candidate) is some(basis) {
+        found.push_unique(Lead { place: copy survivor.place, basis })
+      }
+    }
+  }
+
+  found.sort_by(lead => (Int(lead.basis), -likeness(lead.place, case.place)))
+  if found.first() is some(best) and best.basis.is_proof() {
+    found.retain(lead => lead.basis.is_proof())
+  }
+
+  found.truncate(max_leads)
+  found
+}
+
+// Counts the names that two places share at their ends, since a folder that moves keeps its
+// insides.
+fn likeness(a: [Text], b: [Text]) -> Int {
+  var count = 0
+  while count < min(a.size, b.size)
+      and names.key(a[a.size - 1 - count]) == names.key(b[b.size - 1 - count]) {
+    count += 1
+  }
+
+  count
+}
+
+fn names_of(case: Case) -> List<Text> { [case.place[case.place.size - 1]] + case.stand_ins }
+
+fn facts_of(case: Case) -> List<Facts> {
+  Set.of(case.evidence.citations.map((_, citation) => citation.trace.facts)).keys()
+}
+
+fn traits_of_case(case: Case) -> List<Trait> {
+  folder = case.place[..case.place.size - 1]
+  recorded = facts_of(case)
+  names_of(case)
+    .flat_map(name => recorded.flat_map(facts => traits(folder, name, facts.size, facts.modified)))
+}
+
+fn traits(folder: [Text], name: Str, size: Int?, modified: Int?) -> List<Trait> {
+  key = names.key(name)
+  var all: List<Trait> = [:name(key), :name_in_folder(key, names.key(folder.last() else ""))]
+  if size is some(bytes) {
+    all.push(:name_and_size(key, bytes))
+    if modified is some(time) {
+      stamp = Stamp { size: bytes, modified: time }
+      all.push(:name_and_stamp(key, stamp))
+      all.push(:extension_and_stamp(names.stem_and_extension(name).1, stamp))
+    }
+  }
+
+  all
+}
