@@ -1,11 +1,10 @@
 // Collects the traces from the files that survive on the drive, and from thumbnail caches.
-import codec
 import io
-import sha256
 import ./casefile { Casefile, Target }
+import ./checksums
 import ./companions { Owner }
 import ./drive { Drive, Listing }
-import ./evidence { Facts, Fingerprint, Preview, Trace }
+import ./evidence { Facts, Fingerprint, Kind, Preview, Trace }
 import ./names { Place }
 import ./numbering
 import ./projects
@@ -78,6 +77,7 @@ fn Collection.add_file(edit self, drive: Drive, source: Source, size: Int) {
 fn Collection.add_project(edit self, drive: Drive, source: Source, syntax: Syntax) {
   var reader = projects.Reader.new(syntax)
   contents = @checksum(source, chunk => reader.add(chunk)) else return
+  kind: Kind = if syntax is :sha256_list | :checksum_list { :checksums } else { :project }
   for reference in take reader.finish() {
     target = Target {
       folder: copy source.folder,
@@ -86,8 +86,14 @@ fn Collection.add_project(edit self, drive: Drive, source: Source, syntax: Synta
       ignores_case: true,
     }
 
-    fingerprint = Fingerprint { kind: :project, contents: copy contents }
-    trace = Trace { fingerprint, source: source.path, says: "refers to {reference.written}" }
+    fingerprint = Fingerprint { kind, contents: copy contents }
+    trace = Trace {
+      fingerprint,
+      source: source.path,
+      says: "refers to {reference.written}",
+      facts: Facts { sha256: reference.sha256 },
+    }
+
     @casefile.add(drive, target, trace)
   }
 }
@@ -193,14 +199,8 @@ fn Collection.add_gaps(edit self, drive: Drive, folder: Place, listing: Listing)
 // Passes the file's bytes to `each` and returns their SHA-256 in hex, or notes why it couldn't be
 // read.
 fn Collection.checksum(edit self, source: Source, each: fn([u8])) -> Text? {
-  var hash = sha256.Sha256.new()
-  source.top.open(source.path).read_with(chunk => {
-    hash.add(chunk)
-    each(chunk)
-  }) catch e {
+  checksums.of_file(source.top, source.path, each) catch e {
     @unopened[source.path] = "{e.reason}"
     return none
   }
-
-  codec.hex(hash.digest())
 }

@@ -4,6 +4,7 @@ pub table Kind | label: Str {
   link         | "dangling link"
   companion    | "companion"
   project      | "project"
+  checksums    | "checksum list"
   thumbnail    | "thumbnail"
   gap          | "numbering gap"
 }
@@ -15,7 +16,7 @@ pub data Fingerprint { kind: Kind, contents: Text }
 pub data Preview { cache: Size?, path: Text, bytes: Int }
 
 // What a trace records of the file itself. `modified` is in seconds since 1970.
-pub data Facts { size: Int? = none, modified: Int? = none }
+pub data Facts { size: Int? = none, modified: Int? = none, sha256: Text? = none }
 
 pub data Trace {
   fingerprint: Fingerprint,

@@ -5,13 +5,14 @@ import ./names { Place }
 
 // What ties a survivor to the absent file, from the strongest to the weakest.
 pub table Basis  | words: Str         | reason: Str {
+  checksum       | "moved to"         | "the same SHA-256"
   name_and_stamp | "moved to"         | "the same name, size and time"
   stamp          | "maybe renamed to" | "the only file of its size and time"
   name           | "maybe moved to"   | "the same name"
   other_contents | "probably not"     | "the same name, but other contents"
 }
 
-pub fn Basis.is_proof(self) -> Bool { self is :name_and_stamp }
+pub fn Basis.is_proof(self) -> Bool { self is :checksum | :name_and_stamp }
 
 pub fn Basis.is_hint(self) -> Bool { self is :stamp | :name }
 
@@ -19,18 +20,32 @@ pub data Lead { place: Place, basis: Basis }
 
 // A folder has no stamp. `has_rare_stamp` says that no other file of its type has its size and
 // time, as the frames of one render may.
-pub data Candidate { has_same_name: Bool, stamp: Stamp?, has_rare_stamp: Bool }
+pub data Candidate {
+  has_same_name: Bool,
+  stamp: Stamp?,
+  has_rare_stamp: Bool,
+  sha256: Text? = none,
+}
 
 // Each of `recorded` comes from one trace, and they may describe different versions of the file.
 pub fn compare(recorded: [Facts], candidate: Candidate) -> Basis? {
-  // A name alone never proves a move. One trace has to record the survivor's size and its time.
-  claim (result is some(basis) and basis.is_proof())
-    == (candidate.has_same_name and candidate.stamp is some(stamp) and any facts in recorded {
-      facts.size == stamp.size and facts.modified == stamp.modified
-    })
+  // A name alone never proves a move. One trace has to record the survivor's checksum, or else both
+  // its size and its time.
+  spec has_checksum = candidate.sha256 is some(sum)
+    and any facts in recorded { facts.sha256 == sum }
+  spec has_stamp = candidate.stamp is some(stamp) and any facts in recorded {
+    facts.size == stamp.size and facts.modified == stamp.modified
+  }
+
+  claim (result is some(:checksum | :name_and_stamp))
+    == (has_checksum or (candidate.has_same_name and has_stamp))
 
   // A file of the same name is always mentioned.
   claim if candidate.has_same_name { result is not none }
+
+  if candidate.sha256 is some(own) and recorded.any(facts => facts.sha256 == own) {
+    return :checksum
+  }
 
   has_same_stamp = candidate.stamp is some(own)
     and recorded.any(facts => facts.size == own.size and facts.modified == own.modified)
@@ -39,6 +54,10 @@ pub fn compare(recorded: [Facts], candidate: Candidate) -> Basis? {
   }
 
   if has_same_stamp { return :name_and_stamp }
+
+  if candidate.sha256 is not none and recorded.any(facts => facts.sha256 is not none) {
+    return :other_contents
+  }
 
   sizes = recorded.filter_map(facts => facts.size)
   if sizes.is_empty() or (candidate.stamp is some(own) and sizes.has(own.size)) {

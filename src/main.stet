@@ -16,6 +16,7 @@ data Options {
   drive: cli.File,  // the folder to survey
   was_at: List<Text>,  // a path that projects know the drive by, such as /Volumes/Desk or G:
   thumbnails: List<cli.File>,  // a thumbnail cache to read besides your own
+  checksum_all: Bool,  // read every file, to find renamed ones by their recorded SHA-256
   cross_mounts: Bool,  // also survey other disks that are mounted inside it
 }
 
@@ -64,6 +65,7 @@ fn run_survey(options: Options) -> Survey {
     home,
     former_homes,
     crosses_mounts: options.cross_mounts,
+    checksums_all: options.checksum_all,
   })
 }
 

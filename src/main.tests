@@ -1,5 +1,7 @@
 // These tests run the real main on a simulated machine, whose drive is /here/desk.
+import codec
 import file_details
+import sha256
 import server/scenarios { CommandResult, run_command, start_command }
 import ./samples
 
@@ -121,7 +123,7 @@ test "a companion that can't be read still names its file" with scenarios {
     file_details.chmod("desk/wards.shx", 0)
     result = run_command("desk")
     expect result.exit_code == 1 and result.stdout.contains("wards.shp  [lost, 1 trace]")
-    expect result.stdout.ends_with("may hold more traces:\n  wards.shx: access is denied\n")
+    expect result.stdout.ends_with("or be files that moved:\n  wards.shx: access is denied\n")
   })
 }
 
@@ -238,4 +240,22 @@ test "an absent file is looked for elsewhere on the drive" with scenarios {
 
       """
   })
+}
+
+test "a recorded checksum proves or rules out a move" with scenarios {
+  sums = ["a.png", "b.png", "c.png"].map(name => "{codec.hex(sha256.sha256(name))}  {name}\n")
+  with_desk(
+    [
+      ("desk/SHA256SUMS", sums.join("")),
+      ("desk/new/a.png", "a.png"),
+      ("desk/new/b.png", "another picture"),
+      ("desk/new/renamed.png", "c.png"),
+    ],
+    () => {
+      expect verdicts()
+        == ["a.png  [moved, 1 trace]", "b.png  [lost, 1 trace]", "c.png  [lost, 1 trace]"]
+      expect run_command("desk --checksum-all").stdout
+        .contains("moved to new/renamed.png: the same SHA-256")
+    },
+  )
 }

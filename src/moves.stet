@@ -12,21 +12,32 @@ const max_leads = 3
 
 // Something that an absent file and a survivor may share. Names are given by their keys.
 type Trait =
+  | checksum(Text)
   | name(Text)
   | name_in_folder(Text, Text)
   | name_and_size(Text, Int)
   | name_and_stamp(Text, Stamp)
   | extension_and_stamp(Text, Stamp)
 
-data Survivor { place: Place, stamp: Stamp? }
+data Survivor { place: Place, stamp: Stamp?, sha256: Text? }
 
 // The first few survivors with each trait that some absent file has.
 pub type Index { survivors: Map<Trait, List<Survivor>> }
 
-pub fn Index.new(drive: Drive, cases: [Case]) -> Index {
-  var survivors = Map<Trait, List<Survivor>>()
+// `checksum` reads a whole file. So it's called only for the namesakes of a file whose checksum is
+// recorded, unless `checksums_all` is set.
+pub fn Index.new(
+  drive: Drive,
+  cases: [Case],
+  checksums_all: Bool,
+  checksum: fn(Str) -> Text?,
+) -> Index {
+  var survivors = Map<Trait, List<Survivor>>(), checksummed = Set<Text>()
   for case in cases {
     for wanted in take traits_of_case(case) { survivors[wanted] = [] }
+    if facts_of(case).any(facts => facts.sha256 is not none) {
+      checksummed.extend(names_of(case).map(name => names.key(name)))
+    }
   }
 
   for folder, listing in drive.folders {
@@ -34,9 +45,17 @@ pub fn Index.new(drive: Drive, cases: [Case]) -> Index {
     for name, entry in listing.entries {
       if entry is :link(_) | :other { continue }
       stamp = if entry is :file(its) { its } else { none }
-      for shared in traits(folder, name, stamp?.size, stamp?.modified) {
+      is_wanted = not checksummed.is_empty() and (checksums_all or checksummed.has(names.key(name)))
+      sha256 = if stamp is not none and is_wanted {
+        checksum(names.path(names.child(folder, name)))
+      } else {
+        none
+      }
+
+      facts = Facts { size: stamp?.size, modified: stamp?.modified, sha256 }
+      for shared in traits(folder, name, facts) {
         if edit survivors.get(shared) is some(few) and few.size < max_leads {
-          few.push(Survivor { place: names.child(folder, name), stamp })
+          few.push(Survivor { place: names.child(folder, name), stamp, sha256: copy facts.sha256 })
         }
       }
     }
@@ -57,6 +76,7 @@ pub fn Index.leads(self, case: Case) -> List<Lead> {
       candidate = Candidate {
         has_same_name: keys.has(names.key(survivor.place[survivor.place.size - 1])),
         stamp: survivor.stamp,
+        sha256: copy survivor.sha256,
         has_rare_stamp: shared is :extension_and_stamp(_, _) and few.size == 1,
       }
 
@@ -96,16 +116,16 @@ fn facts_of(case: Case) -> List<Facts> {
 fn traits_of_case(case: Case) -> List<Trait> {
   folder = case.place[..case.place.size - 1]
   recorded = facts_of(case)
-  names_of(case)
-    .flat_map(name => recorded.flat_map(facts => traits(folder, name, facts.size, facts.modified)))
+  names_of(case).flat_map(name => recorded.flat_map(facts => traits(folder, name, facts)))
 }
 
-fn traits(folder: [Text], name: Str, size: Int?, modified: Int?) -> List<Trait> {
+fn traits(folder: [Text], name: Str, facts: Facts) -> List<Trait> {
   key = names.key(name)
   var all: List<Trait> = [:name(key), :name_in_folder(key, names.key(folder.last() else ""))]
-  if size is some(bytes) {
+  if facts.sha256 is some(sum) { all.push(:checksum(sum)) }
+  if facts.size is some(bytes) {
     all.push(:name_and_size(key, bytes))
-    if modified is some(time) {
+    if facts.modified is some(time) {
       stamp = Stamp { size: bytes, modified: time }
       all.push(:name_and_stamp(key, stamp))
       all.push(:extension_and_stamp(names.stem_and_extension(name).1, stamp))

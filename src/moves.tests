@@ -19,7 +19,10 @@ fn leads_for(path: Str, facts: Facts, survivors: [(Text, Int)]) -> List<Text> {
   }
 
   case = Case { place: names.split(path), stand_ins: [], evidence: Evidence.new(trace) }
-  Index.new(drive, [case]).leads(case).map(lead => "{lead.basis.name} {names.path(lead.place)}")
+  Index
+    .new(drive, [case], false, _ => none)
+    .leads(case)
+    .map(lead => "{lead.basis.name} {names.path(lead.place)}")
 }
 
 test "the best lead is found behind any number of namesakes" {

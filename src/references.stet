@@ -3,7 +3,7 @@ import system
 import ./names
 
 // `written` is the text as the project has it. `stand_ins` are other names that it could mean.
-pub data Reference { written: Text, path: Text, stand_ins: List<Text> = [] }
+pub data Reference { written: Text, path: Text, stand_ins: List<Text> = [], sha256: Text? = none }
 
 // Linux takes no longer path.
 pub const max_path_bytes = 4096

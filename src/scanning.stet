@@ -4,6 +4,7 @@
 // damaged project still gives up its references, and a large one can be scanned in pieces.
 import html
 import json
+import ./checksums
 import ./names
 import ./references { Reference, max_path_bytes }
 
@@ -14,11 +15,22 @@ pub table Syntax | extensions: Str {
   latex          | "tex"
   code           | "json jsonl ipynb gltf js mjs jsx ts py r jl do gp"
   settings       | "yaml yml toml ini cfg conf desktop url m3u m3u8 pls"
+  sha256_list    | "sha256 sha256sum sha256sums"
+  checksum_list  | "md5 md5sum md5sums sha1 sha1sums sha512 sha512sums b2sums checksums"
   prose          | "txt lst proj project"
 }
 
 pub fn syntax_of(name: Str) -> Syntax? {
-  (_, extension) = names.stem_and_extension(name)
+  (stem, extension) = names.stem_and_extension(name)
+
+  // A list of checksums may be SHA256SUMS or checksums.txt.
+  if extension is "" | "txt" {
+    lower = stem.lower_ascii()
+    for list in [Syntax.sha256_list, Syntax.checksum_list] {
+      if list.extensions.words().has(lower[..]) { return list }
+    }
+  }
+
   Syntax.all.first_where(syntax => syntax.extensions.words().has(extension[..]))
 }
 
@@ -29,6 +41,8 @@ pub fn scan(syntax: Syntax, text: Str) -> List<Reference> {
     :markdown => in_markdown(text) + in_attributes(text)
     :latex => in_latex(text)
     :code => in_quotes(text)
+    :sha256_list | :checksum_list =>
+      text.lines().filter_map(line => checksums.read_line(line, syntax is :sha256_list))
     :settings | :prose => text.lines().flat_map(line => in_line(line, syntax))
   }
 }

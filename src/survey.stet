@@ -1,5 +1,6 @@
 // Runs a whole survey: lists the drive, collects its traces, and judges the names that they give.
 import io
+import ./checksums
 import ./collecting { Cache }
 import ./drive { Drive }
 import ./findings { Finding }
@@ -11,6 +12,7 @@ pub data Plan {
   home: Text,
   former_homes: List<Text> = [],
   crosses_mounts: Bool = false,
+  checksums_all: Bool = false,
 }
 
 pub data Survey {
@@ -42,9 +44,15 @@ pub fn run(top: io.Folder, caches: [Cache], plan: Plan) -> Survey {
   var drive = Drive.new(plan.home, plan.former_homes)
   listing.fill(edit drive, top, plan.crosses_mounts)
 
-  collection = collecting.collect(top, drive, caches)
+  var collection = collecting.collect(top, drive, caches)
   cases = collection.casefile.cases()
-  index = moves.Index.new(drive, cases)
+  index = moves.Index.new(drive, cases, plan.checksums_all, path => {
+    checksums.of_file(top, path, _ => {}) catch e {
+      collection.unopened[path] = "{e.reason}"
+      return none
+    }
+  })
+
   judged = cases.filter_map(case => findings.judge(drive, case, index.leads(case)))
   Survey {
     home: plan.home,

@@ -40,7 +40,7 @@ pub fn caveats(survey: Survey) -> List<Caveat> {
       lines: survey.drive.unread.map((place, reason) => "{names.path(place)}: {reason}"),
     },
     Caveat {
-      heading: "Files that couldn't be read, and may hold more traces:",
+      heading: "Files that couldn't be read. They may hold more traces, or be files that moved:",
       lines: survey.unopened.map((path, reason) => "{path}: {reason}"),
     },
     Caveat {
