@@ -10,6 +10,7 @@ import ./numbering
 import ./projects
 import ./scanning { Syntax }
 import ./thumbnails { Label, Subject }
+import ./trash
 
 // A desktop's folder of thumbnails, off the drive. The user's own is mostly about other disks.
 pub data Cache { folder: io.Folder, is_users_own: Bool }
@@ -27,6 +28,11 @@ pub fn collect(top: io.Folder, drive: Drive, caches: [Cache]) -> Collection {
   var collection = Collection {}
   for folder, listing in drive.folders {
     if names.is_machinery(folder) { continue }
+    if trash.holds(folder) {
+      collection.add_trash(top, drive, folder, listing)
+      continue
+    }
+
     for name, entry in listing.entries {
       source = Source { top, folder, name, path: names.path(names.child(folder, name)) }
       match entry {
@@ -52,7 +58,8 @@ fn Collection.add_link(edit self, drive: Drive, source: Source, target: Str) {
 
 fn Collection.add_file(edit self, drive: Drive, source: Source, size: Int) {
   if thumbnails.has_cache_name(source.name) {
-    label = @read_label(source.top, source.path, source.path) else return
+    label =
+      thumbnails.read_label(@read(source.top, source.path, source.path) else return) else return
     base = if label.path.starts_with("/") {
       []
     } else {
@@ -152,7 +159,7 @@ fn Collection.add_cache(edit self, drive: Drive, cache: Cache, index: Size) {
     if entry.stat.kind is not :file or not thumbnails.has_cache_name(name) { continue }
 
     shown = folder.name_of(entry.name)
-    label = @read_label(folder, entry.name, shown) else continue
+    label = thumbnails.read_label(@read(folder, entry.name, shown) else continue) else continue
     target = Target { folder: [], path: label.path }
     if not label.path.starts_with("/") or (cache.is_users_own and not target.is_on(drive)) {
       continue
@@ -163,11 +170,12 @@ fn Collection.add_cache(edit self, drive: Drive, cache: Cache, index: Size) {
   }
 }
 
-fn Collection.read_label(edit self, folder: io.Folder, path: Str, shown: Str) -> Label? {
-  thumbnails.read_label(folder.read(path) catch e {
+// Returns a small file's bytes, or notes under the name `shown` why it couldn't be read.
+fn Collection.read(edit self, folder: io.Folder, path: Str, shown: Str) -> List<u8>? {
+  folder.read(path) catch e {
     @unopened[shown] = "{e.reason}"
     return none
-  })
+  }
 }
 
 fn trace_of(label: Label, source: Str, preview: Preview) -> Trace {
@@ -179,6 +187,26 @@ fn trace_of(label: Label, source: Str, preview: Preview) -> Trace {
     says: "shows {label.path}",
     facts: Facts { size: label.size, modified: label.modified },
     preview: if label.is_blank { none } else { preview },
+  }
+}
+
+fn Collection.add_trash(edit self, top: io.Folder, drive: Drive, folder: Place, listing: Listing) {
+  for name, entry in listing.entries {
+    if entry is not :file(_) or not trash.is_record(folder, name) { continue }
+
+    source = names.path(names.child(folder, name))
+    contents = @read(top, source, source) else continue
+    record = trash.read_record(folder, name, contents) else continue
+    @casefile.add(
+      drive,
+      Target { folder: record.base, path: record.path },
+      Trace {
+        fingerprint: Fingerprint { kind: :trash, contents: contents.utf8_lossy() },
+        source,
+        says: "was at {record.path}",
+        facts: Facts { went_to: record.went_to },
+      },
+    )
   }
 }
 

@@ -1,4 +1,5 @@
 // Traces, and the evidence that they add up to for one absent file.
+import ./names { Place }
 
 pub table Kind | label: Str {
   link         | "dangling link"
@@ -6,6 +7,7 @@ pub table Kind | label: Str {
   project      | "project"
   checksums    | "checksum list"
   thumbnail    | "thumbnail"
+  trash        | "trash record"
   gap          | "numbering gap"
 }
 
@@ -16,7 +18,12 @@ pub data Fingerprint { kind: Kind, contents: Text }
 pub data Preview { cache: Size?, path: Text, bytes: Int }
 
 // What a trace records of the file itself. `modified` is in seconds since 1970.
-pub data Facts { size: Int? = none, modified: Int? = none, sha256: Text? = none }
+pub data Facts {
+  size: Int? = none,
+  modified: Int? = none,
+  sha256: Text? = none,
+  went_to: Place? = none,
+}
 
 pub data Trace {
   fingerprint: Fingerprint,

@@ -43,7 +43,8 @@ pub fn judge(drive: Drive, case: Case, leads: List<Lead>) -> Finding? {
 
   // A file has moved only if a lead proves it, and is lost only if no lead so much as hints at it.
   claim if result is some(finding) and finding.verdict is :lost | :maybe_moved | :moved {
-    (finding.verdict is :moved) == (any lead in leads { lead.basis is :checksum | :name_and_stamp })
+    (finding.verdict is :moved)
+        == (any lead in leads { lead.basis is :checksum | :trash | :name_and_stamp })
       and (finding.verdict is :lost) == every lead in leads { lead.basis is :other_contents }
   }
 

@@ -6,13 +6,14 @@ import ./names { Place }
 // What ties a survivor to the absent file, from the strongest to the weakest.
 pub table Basis  | words: Str         | reason: Str {
   checksum       | "moved to"         | "the same SHA-256"
+  trash          | "moved to"         | "the trash's own record"
   name_and_stamp | "moved to"         | "the same name, size and time"
   stamp          | "maybe renamed to" | "the only file of its size and time"
   name           | "maybe moved to"   | "the same name"
   other_contents | "probably not"     | "the same name, but other contents"
 }
 
-pub fn Basis.is_proof(self) -> Bool { self is :checksum | :name_and_stamp }
+pub fn Basis.is_proof(self) -> Bool { self is :checksum | :trash | :name_and_stamp }
 
 pub fn Basis.is_hint(self) -> Bool { self is :stamp | :name }
 
@@ -39,6 +40,8 @@ pub fn compare(recorded: [Facts], candidate: Candidate) -> Basis? {
 
   claim (result is some(:checksum | :name_and_stamp))
     == (has_checksum or (candidate.has_same_name and has_stamp))
+
+  claim result is not some(:trash)
 
   // A file of the same name is always mentioned.
   claim if candidate.has_same_name { result is not none }

@@ -259,3 +259,24 @@ test "a recorded checksum proves or rules out a move" with scenarios {
     },
   )
 }
+
+test "what's in the trash has moved, and what has left it is lost" with scenarios {
+  with_desk(
+    [
+      ("desk/.Trash-1000/files/art.2/a.png", "a"),
+      ("desk/.Trash-1000/files/art.2/page.html", `<img src="../beside.png">`),
+      ("desk/.Trash-1000/info/art.2.trashinfo", "[Trash Info]\nPath=art\n"),
+      ("desk/.Trash-1000/info/c.png.trashinfo", "[Trash Info]\nPath=c.png\n"),
+      ("desk/list.txt", "art/a.png\nart/b.png"),
+    ],
+    () => {
+      expect verdicts() == [
+        "art/  [moved, 1 trace]",
+        "a.png  [moved, 1 trace]",
+        "b.png  [lost, 1 trace]",
+        "c.png  [lost, 1 trace]",
+      ]
+      expect run_command("desk").stdout.count("moved to .Trash-1000/files/art.2/a.png:") == 1
+    },
+  )
+}

@@ -21,8 +21,12 @@ type Trait =
 
 data Survivor { place: Place, stamp: Stamp?, sha256: Text? }
 
-// The first few survivors with each trait that some absent file has.
-pub type Index { survivors: Map<Trait, List<Survivor>> }
+pub type Index {
+  // The first few survivors with each trait that some absent file has.
+  survivors: Map<Trait, List<Survivor>>,
+  // Where in the trash each file or folder went, by where it was. A name may be thrown out twice.
+  trashed: Map<Place, List<Place>>,
+}
 
 // `checksum` reads a whole file. So it's called only for the namesakes of a file whose checksum is
 // recorded, unless `checksums_all` is set.
@@ -61,15 +65,21 @@ pub fn Index.new(
     }
   }
 
-  Index { survivors }
+  var trashed = Map<Place, List<Place>>()
+  for case in cases {
+    went_to = facts_of(case).filter_map(facts => facts.went_to)
+    if not went_to.is_empty() { trashed[case.place] = went_to }
+  }
+
+  Index { survivors, trashed }
 }
 
 // Returns the survivors that the case's file may have become, with the likeliest first.
-pub fn Index.leads(self, case: Case) -> List<Lead> {
+pub fn Index.leads(self, drive: Drive, case: Case) -> List<Lead> {
   keys = names_of(case).map(name => names.key(name))
   recorded = facts_of(case)
 
-  var found = List<Lead>()
+  var found = @in_trash(drive, case.place)
   for shared in traits_of_case(case) {
     few = @survivors[shared]
     for survivor in few {
@@ -81,7 +91,7 @@ pub fn Index.leads(self, case: Case) -> List<Lead> {
       }
 
       if leads.compare(recorded, candidate) is some(basis) {
-        found.push_unique(Lead { place: copy survivor.place, basis })
+        found.push(Lead { place: copy survivor.place, basis })
       }
     }
   }
@@ -91,7 +101,25 @@ pub fn Index.leads(self, case: Case) -> List<Lead> {
     found.retain(lead => lead.basis.is_proof())
   }
 
+  // A survivor is listed once, for its strongest reason.
+  var listed = Set<Place>()
+  found.retain(lead => listed.add(lead.place))
   found.truncate(max_leads)
+  found
+}
+
+// Finds the file in the trash, whether it was thrown out alone or in a folder.
+fn Index.in_trash(self, drive: Drive, place: [Text]) -> List<Lead> {
+  var found = List<Lead>()
+  for depth in 1..=place.size {
+    for item in @trashed.get(place[..depth]) else continue {
+      if drive.resolve(item, place[depth..].join("/")) is :inside(now)
+          and drive.standing(now) is :present {
+        found.push(Lead { place: now, basis: :trash })
+      }
+    }
+  }
+
   found
 }
 

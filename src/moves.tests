@@ -21,7 +21,7 @@ fn leads_for(path: Str, facts: Facts, survivors: [(Text, Int)]) -> List<Text> {
   case = Case { place: names.split(path), stand_ins: [], evidence: Evidence.new(trace) }
   Index
     .new(drive, [case], false, _ => none)
-    .leads(case)
+    .leads(drive, case)
     .map(lead => "{lead.basis.name} {names.path(lead.place)}")
 }
 

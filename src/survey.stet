@@ -53,7 +53,7 @@ pub fn run(top: io.Folder, caches: [Cache], plan: Plan) -> Survey {
     }
   })
 
-  judged = cases.filter_map(case => findings.judge(drive, case, index.leads(case)))
+  judged = cases.filter_map(case => findings.judge(drive, case, index.leads(drive, case)))
   Survey {
     home: plan.home,
     drive,
