@@ -1,4 +1,5 @@
 // Follows each trace to the place that it points to, and merges those that point to the same one.
+import ./copies { Pointer }
 import ./drive { Drive }
 import ./evidence { Evidence, Preview, Trace }
 import ./names { Place }
@@ -27,9 +28,14 @@ fn Target.survives_at(self, drive: Drive, place: [Text]) -> Bool {
 }
 
 // All the evidence for one name that wasn't seen on the drive, and its largest preview.
-pub data Case { place: Place, stand_ins: List<Text>, evidence: Evidence, preview: Preview? = none }
-
-data Pointer { trace: Trace, place: Place, stand_ins: List<Text> }
+pub data Case {
+  place: Place,
+  stand_ins: List<Text>,
+  evidence: Evidence,
+  preview: Preview? = none,
+  // The places that copies of its traces lead to instead.
+  other_places: Set<Place> = Set(),
+}
 
 pub type Casefile {
   pointers: List<Pointer> = [],
@@ -70,26 +76,31 @@ fn Casefile.respell(edit self, drive: Drive, place: [Text]) -> Place {
   spelled
 }
 
-// Returns where the pointer's file was. If other traces give one of its stand-ins, it's that one.
-fn Casefile.place_of(self, pointer: Pointer) -> Place {
+// If other traces give one of the pointer's stand-ins, its file is taken to be that one.
+fn Casefile.completed(self, pointer: Pointer) -> Pointer {
   folder = pointer.place[..pointer.place.size - 1]
   for other in pointer.stand_ins {
     if @spellings.get(names.child(folder, names.key(other))) is some(name) {
-      return names.child(folder, name)
+      return Pointer { trace: pointer.trace, place: names.child(folder, name), stand_ins: [] }
     }
   }
 
-  pointer.place
+  pointer
 }
 
 // Returns a case for each absent name, in the order of their places.
-pub fn Casefile.cases(self) -> List<Case> {
+pub fn Casefile.cases(self, drive: Drive) -> List<Case> {
+  var pointers = @pointers.map(pointer => @completed(pointer))
+  copies.gather(drive, edit pointers)
+
   var cases = Map<Place, Case>()
-  for pointer in @pointers {
-    place = @place_of(pointer)
-    stand_ins = if place == pointer.place { pointer.stand_ins[..] } else { [] }
-    edit case = cases.get_or_insert_by(place, () => {
-      Case { place, stand_ins: copy stand_ins, evidence: Evidence.new(pointer.trace) }
+  for pointer in pointers {
+    edit case = cases.get_or_insert_by(pointer.place, () => {
+      Case {
+        place: pointer.place,
+        stand_ins: pointer.stand_ins,
+        evidence: Evidence.new(pointer.trace),
+      }
     })
 
     case.evidence.add(pointer.trace)
@@ -97,7 +108,8 @@ pub fn Casefile.cases(self) -> List<Case> {
       case.preview = preview
     }
 
-    if stand_ins.is_empty() { case.stand_ins.clear() }  // This trace knows the whole name.
+    if pointer.moved_from is some(other) { case.other_places.add(other) }
+    if pointer.stand_ins.is_empty() { case.stand_ins.clear() }  // This trace knows the whole name.
   }
 
   without_settled_guesses(cases.values().sorted_by(case => case.place[..]))

@@ -28,6 +28,10 @@ pub fn draw(survey: Survey) -> Text {
     add_line(edit out, "{start}{slash}  [{finding.verdict.label}, {wording.weight(finding)}]")
 
     margin = "{rails.join("")}{if has_children { "│ " } else { "  " }}"
+    for place in finding.other_places {
+      add_line(edit out, "{margin}? {wording.other_place(place)}")
+    }
+
     for lead in finding.leads { add_line(edit out, "{margin}→ {wording.lead(lead)}") }
     for _, cited in finding.evidence.citations {
       add_line(edit out, "{margin}· {wording.citation(cited)}")

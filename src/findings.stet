@@ -18,6 +18,8 @@ pub type Finding {
   pub readonly place: Place,
   pub readonly evidence: Evidence,
   pub readonly preview: Preview?,
+  // The places that copies of its traces lead to instead.
+  pub readonly other_places: List<Place>,
   pub readonly leads: List<Lead>,
   pub readonly verdict: Verdict,
 }
@@ -54,7 +56,14 @@ pub fn judge(drive: Drive, case: Case, leads: List<Lead>) -> Finding? {
     :absent => if case.evidence.is_only_gaps() { :guess } else { whereabouts(leads) }
   }
 
-  Finding { place: case.place, evidence: case.evidence, preview: case.preview, leads, verdict }
+  Finding {
+    place: case.place,
+    evidence: case.evidence,
+    preview: case.preview,
+    other_places: case.other_places.keys(),
+    leads,
+    verdict,
+  }
 }
 
 fn whereabouts(leads: [Lead]) -> Verdict {

@@ -280,3 +280,18 @@ test "what's in the trash has moved, and what has left it is lost" with scenario
     },
   )
 }
+
+test "a project's copy in another folder doesn't double the loss" with scenarios {
+  with_desk([("desk/backup/old/a.md", "![](b.png)"), ("desk/work/a.md", "![](b.png)")], () => {
+    expect run_command("desk").stdout == """
+      /here/desk
+      └── work/
+          └── b.png  [lost, 1 trace]
+                ? or at backup/old/b.png, going by a copy of its trace
+                · project backup/old/a.md: refers to b.png (counted once with work/a.md)
+
+      1 lost.
+
+      """
+  })
+}

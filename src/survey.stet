@@ -45,7 +45,7 @@ pub fn run(top: io.Folder, caches: [Cache], plan: Plan) -> Survey {
   listing.fill(edit drive, top, plan.crosses_mounts)
 
   var collection = collecting.collect(top, drive, caches)
-  cases = collection.casefile.cases()
+  cases = collection.casefile.cases(drive)
   index = moves.Index.new(drive, cases, plan.checksums_all, path => {
     checksums.of_file(top, path, _ => {}) catch e {
       collection.unopened[path] = "{e.reason}"

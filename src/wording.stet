@@ -19,6 +19,10 @@ pub fn lead(found: Lead) -> Text {
   "{found.basis.words} {names.path(found.place)}: {found.basis.reason}"
 }
 
+pub fn other_place(place: [Text]) -> Text {
+  "or at {names.path(place)}, going by a copy of its trace"
+}
+
 pub fn totals(survey: Survey) -> Text {
   var parts = List<Text>()
   for verdict in Verdict.all {
