@@ -2,7 +2,7 @@
 import codec
 import file_details
 import sha256
-import server/scenarios { CommandResult, run_command, start_command }
+import server/scenarios { CommandResult, read_file, run_command, start_command }
 import ./samples
 
 fn with_desk(files: [(Str, [u8])] = [], scene: fn()) {
@@ -293,5 +293,46 @@ test "a project's copy in another folder doesn't double the loss" with scenarios
       1 lost.
 
       """
+  })
+}
+
+test "the page has the evidence and the largest preview, and escapes every name" with scenarios {
+  large = samples.png(
+    256,
+    samples.png_chunk("tEXt", "Thumb::URI\u{0}file:///here/desk/a.psd")
+      + samples.png_chunk("IDAT", [0; 99]),
+  )
+  with_desk(
+    [
+      ("cache/a/{hashed}", samples.thumbnail("file:///here/desk/a.psd")),
+      ("cache/b/{hashed}", large),
+      ("desk/.thumbs/b.jpg", "<script>"),
+    ],
+    () => {
+      file_details.make_symlink("<b>/<script>.png", "desk/link")
+      expect run_command("desk --thumbnails cache --html out.html")
+        == run_command("desk --thumbnails cache")
+
+      html = read_file("out.html") else panic("the page was saved")
+      expect html.count("<img") == 1
+        and html.contains("data:image/png;base64,{codec.base64(large)}")
+      expect html.contains("The preview .thumbs/b.jpg couldn't be shown.")
+      expect html.contains("dangling link link: points to &lt;b&gt;/&lt;script&gt;.png")
+      expect not html.contains("<script") and not html.contains("<b>")
+    },
+  )
+}
+
+test "the page is never written on the drive" with scenarios {
+  with_desk(() => {
+    file_details.make_symlink("desk", "door")
+    file_details.make_symlink("desk/out.html", "trap.html")
+    for out in ["desk/out.html", "door/out.html", "trap.html"] {
+      result = run_command("desk --html {out}")
+      expect result.exit_code == 2 and result.stderr.contains("off the drive")
+    }
+
+    expect io.list_names("desk").is_empty()
+    expect run_command("desk --html nowhere/out.html").exit_code == 3
   })
 }
