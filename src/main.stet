@@ -9,6 +9,7 @@ import settings
 import ./collecting { Cache }
 import ./drawing
 import ./evidence { Preview }
+import ./inventory
 import ./page
 import ./references
 import ./survey { Plan, Survey }
@@ -20,6 +21,7 @@ claim never uses files except [files.read, run]
 data Options {
   drive: cli.File,  // the folder to survey
   html: cli.File?,  // also write a page with the previews, which has to be off the drive
+  json: Bool,  // print JSON in place of the drawing
   was_at: List<Text>,  // a path that projects know the drive by, such as /Volumes/Desk or G:
   thumbnails: List<cli.File>,  // a thumbnail cache to read besides your own
   checksum_all: Bool,  // read every file, to find renamed ones by their recorded SHA-256
@@ -107,7 +109,9 @@ fn run(options: Options, drive: Path, html: Path?) -> Bool {
       io.save_with(file, add => page.write(result, preview => load(preview, top, caches), add))
     }
 
-    io.with_stdout(add => add(drawing.draw(result)))
+    io.with_stdout(
+      add => add(if options.json { "{inventory.encode(result)}\n" } else { drawing.draw(result) })
+    )
   } catch cause {
     fail WriteFailed { cause }
   }

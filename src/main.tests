@@ -336,3 +336,15 @@ test "the page is never written on the drive" with scenarios {
     expect run_command("desk --html nowhere/out.html").exit_code == 3
   })
 }
+
+test "--json lists the same findings" with scenarios {
+  with_desk([("desk/new/a.png", "a"), ("desk/locked/x", "")], () => {
+    file_details.chmod("desk/locked", 0)
+    for link in ["one", "two"] { file_details.make_symlink("a.png", "desk/{link}") }
+    expected = `{"drive":"/here/desk","findings":[{"path":"a.png","verdict":"maybe_moved",`
+      + `"traces":[{"kind":"link","source":"one","says":"points to a.png","copies":["two"]}],`
+      + `"leads":[{"path":"new/a.png","basis":"name"}],"other_paths":[]}],`
+      + `"unread_folders":{"locked":"access is denied"},"unread_files":{},"traces_off_drive":{}}`
+    expect run_command("desk --json") == CommandResult { exit_code: 1, stdout: "{expected}\n" }
+  })
+}
