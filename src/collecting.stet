@@ -51,6 +51,8 @@ pub fn collect(top: io.Folder, drive: Drive, caches: [Cache]) -> Collection {
 }
 
 fn Collection.add_link(edit self, drive: Drive, source: Source, target: Str) {
+  if source.name.starts_with(".#") { return }  // Emacs locks a file by a link to a user's name.
+
   fingerprint = Fingerprint { kind: :link, contents: target }
   trace = Trace { fingerprint, source: source.path, says: "points to {target}" }
   @casefile.add(drive, Target { folder: source.folder, path: target }, trace)
@@ -117,11 +119,15 @@ fn Collection.add_companion(edit self, drive: Drive, source: Source, owner: Owne
 
   // The name is the trace, so it stands even if the file can't be read. Its bytes only tell copies
   // apart.
+  var is_preset = false
   contents = if owner.is_boilerplate {
     source.path
   } else {
-    @checksum(source, _ => {}) else owner.role
+    @checksum(source, chunk => if chunk.contains("crs:PresetType") { is_preset = true })
+      else owner.role
   }
+
+  if is_preset { return }  // Lightroom's presets are .xmp files that never had a picture.
 
   fingerprint = Fingerprint { kind: :companion, contents }
   trace = Trace { fingerprint, source: source.path, says: "{owner.role} for {owner.name}" }

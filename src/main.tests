@@ -348,3 +348,10 @@ test "--json lists the same findings" with scenarios {
     expect run_command("desk --json") == CommandResult { exit_code: 1, stdout: "{expected}\n" }
   })
 }
+
+test "a lock and a preset only look like traces" with scenarios {
+  with_desk([("desk/Warm.xmp", `<rdf:Description crs:PresetType="Normal"/>`)], () => {
+    file_details.make_symlink("jo@desk.4242", "desk/.#notes.txt")
+    expect verdicts().is_empty()
+  })
+}
