@@ -16,8 +16,8 @@ Build it with `stet release -o out/used-to-be`, and try it on a small accident:
 └── vote/
     ├── art/
     │   └── seats.ai  [lost, 2 traces]
-    │         · companion vote/art/._seats.ai: Mac metadata for seats.ai
     │         · project vote/page.svg: refers to art/seats.ai
+    │         · companion vote/art/._seats.ai: Mac metadata for seats.ai
     ├── frame2.png  [guess, 1 trace]
     │     · numbering gap vote/frame1.png: its series jumps to frame3.png
     └── maps/  [missing folder, named by the traces below]
