@@ -35,7 +35,7 @@ pub data Case {
   preview: Preview? = none,
   // The places that copies of its traces lead to instead.
   other_places: Set<Place> = Set(),
-}
+} where place.size > 0  // The drive's top is never absent.
 
 pub type Casefile {
   pointers: List<Pointer> = [],
